@@ -1,0 +1,35 @@
+// Epochs, and the coordinator's log of how each one ended. That log alone decides whether an epoch
+// is committed.
+import ./records { EpochNumber }
+
+// `base` is the boundary that the epoch starts from: the last one that was committed before it.
+pub data Epoch { number: EpochNumber, base: EpochNumber }
+
+// Epoch 0 stands for the empty tables that every server starts with, and counts as committed.
+pub const first_epoch = Epoch { number: 1, base: 0 }
+
+pub type Outcome = committed | canceled
+
+// `outcomes` is indexed by epoch. A canceled epoch's number is never used again, so a message that
+// outlives it can't be mistaken for a new one.
+pub type EpochLog { pub readonly outcomes: List<Outcome>, pub readonly open: Epoch }
+
+pub fn EpochLog.new() -> EpochLog { EpochLog { outcomes: [:committed], open: first_epoch } }
+
+pub fn EpochLog.is_committed(self, number: Int) -> Bool {
+  0 <= number < @outcomes.size and @outcomes[number] == :committed
+}
+
+// Ends the open epoch, and opens the next.
+pub fn EpochLog.decide(edit self, outcome: Outcome) {
+  base = if outcome == :committed { @open.number } else { @open.base }
+  @outcomes.push(outcome)
+  @open = Epoch { number: @outcomes.size, base }
+}
+
+test "an epoch starts from the last one that was committed" {
+  var log = EpochLog()
+  for outcome in [Outcome.committed, :canceled, :canceled] { log.decide(outcome) }
+  expect log.open == Epoch { number: 4, base: 1 }
+  expect [0, 1, 2, 3, 4].filter(number => log.is_committed(number)) == [0, 1]
+}

@@ -1,0 +1,37 @@
+// What the nodes say to each other. Any message may be lost, late, repeated or out of order, so its
+// sender repeats it until it's answered, and handling it twice does no harm.
+import ./epochs { Epoch }
+import ./records { EpochNumber, ServerId }
+
+// An epoch's stages, in order. The coordinator moves on when every server has finished one.
+pub type Stage =
+  | roll_back  // Only after a cancel: return to the boundary, and start nothing yet.
+  | work       // Run submissions, for one slice of time.
+  | close      // Start no more, and wait until your writes to other servers have arrived.
+  | vote       // Save the epoch's work to disk, and promise that you can commit it.
+
+// There's no message for a commit or a cancel. The next epoch's base says which one happened.
+pub data Order { epoch: Epoch, stage: Stage }
+
+// How far a server has got in its epoch.
+pub type Status = waiting | working | closing | closed | voted | lost_work
+
+pub data Report { server: ServerId, epoch: EpochNumber, status: Status }
+
+pub type ServerMessage = | order(Order)
+
+pub type Message = to_server(ServerId, ServerMessage) | to_coordinator(Report)
+
+pub type CancelReason = lost_work(ServerId) | silent(ServerId) | coordinator_restarted
+
+// What a node has just done. This is for whoever is watching, and no node reads it.
+pub type Event = committed(EpochNumber) | canceled(EpochNumber, CancelReason)
+
+// A node's only way to affect the world.
+pub data Outbox { messages: List<Message> = [], events: List<Event> = [] }
+
+pub data Policy {
+  epoch_length: Duration = 50ms,
+  resend_after: Duration = 10ms,
+  silence_limit: Duration = 100ms,  // A server that doesn't answer for this long counts as crashed.
+}

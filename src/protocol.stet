@@ -1,7 +1,7 @@
 // What the nodes say to each other. Any message may be lost, late, repeated or out of order, so its
 // sender repeats it until it's answered, and handling it twice does no harm.
 import ./epochs { Epoch }
-import ./records { EpochNumber, ServerId }
+import ./records { EpochNumber, Row, ServerId, Submission }
 
 // An epoch's stages, in order. The coordinator moves on when every server has finished one.
 pub type Stage =
@@ -18,14 +18,29 @@ pub type Status = waiting | working | closing | closed | voted | lost_work
 
 pub data Report { server: ServerId, epoch: EpochNumber, status: Status }
 
-pub type ServerMessage = | order(Order)
+// A row on its way to the server that keeps it. `sequence` counts the sender's writes in the epoch.
+pub data Write { sender: ServerId, epoch: Epoch, sequence: Size, row: Row }
 
-pub type Message = to_server(ServerId, ServerMessage) | to_coordinator(Report)
+// `revision` is the submission's place among its client's.
+pub data Receipt { submission: Submission, epoch: EpochNumber, revision: Size }
+
+pub type ServerMessage =
+  | submit(Submission)
+  | order(Order)
+  | write(Write)
+  | written(epoch: EpochNumber, sequence: Size)
+
+pub type Message = to_server(ServerId, ServerMessage) | to_coordinator(Report) | to_desk(Receipt)
 
 pub type CancelReason = lost_work(ServerId) | silent(ServerId) | coordinator_restarted
 
 // What a node has just done. This is for whoever is watching, and no node reads it.
-pub type Event = committed(EpochNumber) | canceled(EpochNumber, CancelReason)
+pub type Event =
+  | started(ServerId, EpochNumber, Submission)
+  | voted(ServerId, EpochNumber)
+  | committed(EpochNumber)
+  | canceled(EpochNumber, CancelReason)
+  | rolled_back(ServerId, boundary: EpochNumber)
 
 // A node's only way to affect the world.
 pub data Outbox { messages: List<Message> = [], events: List<Event> = [] }

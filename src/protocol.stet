@@ -41,6 +41,7 @@ pub type Event =
   | committed(EpochNumber)
   | canceled(EpochNumber, CancelReason)
   | rolled_back(ServerId, boundary: EpochNumber)
+  | received(Receipt)
 
 // A node's only way to affect the world.
 pub data Outbox { messages: List<Message> = [], events: List<Event> = [] }

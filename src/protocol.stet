@@ -3,6 +3,9 @@
 import ./epochs { Epoch }
 import ./records { EpochNumber, Row, ServerId, Submission }
 
+// The nodes that can crash.
+pub type Node = coordinator | server(ServerId)
+
 // An epoch's stages, in order. The coordinator moves on when every server has finished one.
 pub type Stage =
   | roll_back  // Only after a cancel: return to the boundary, and start nothing yet.
@@ -42,6 +45,8 @@ pub type Event =
   | canceled(EpochNumber, CancelReason)
   | rolled_back(ServerId, boundary: EpochNumber)
   | received(Receipt)
+  | crashed(Node)
+  | restarted(Node)
 
 // A node's only way to affect the world.
 pub data Outbox { messages: List<Message> = [], events: List<Event> = [] }

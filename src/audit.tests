@@ -1,7 +1,7 @@
 // Watches a cluster, and checks the rules in NOTES.md after each step. Its model is one plain
 // database, which runs an epoch's submissions one at a time at the moment of its commit.
 import ./cluster { Cluster }
-import ./protocol { Event, Receipt }
+import ./protocol { Attempt, Event, Receipt }
 import ./records { Content, Document, Profile, Row, RowKey, Submission }
 
 data Model {
@@ -41,6 +41,8 @@ fn Model.run(edit self, submission: Submission, epoch: Int) {
 pub type Audit {
   model: Model = Model {},
   started: Map<Int, List<Submission>> = Map(),
+  epochs_run_in: Map<Int, List<Int>> = Map(),
+  solo_epochs: Set<Int> = Set(),
   boundary: Int = 0,
   rows_at: Map<Int, Map<RowKey, Row>> = Map.of_pairs([(0, Map())]),
   received: Set<Int> = Set(),
@@ -51,7 +53,7 @@ pub fn Audit.new() -> Audit { Audit {} }
 pub fn Audit.watch(edit self, cluster: Cluster, events: [Event]) {
   for event in events {
     match event {
-      :started(_, epoch, submission) => @started.get_or_insert(epoch, []).push(submission)
+      :started(attempt) => @start(cluster, attempt)
       :committed(epoch) => {
         @check_tables(cluster)
         @commit(epoch)
@@ -76,6 +78,18 @@ pub fn Audit.finish(self, cluster: Cluster, submitted: Int) {
   expect @received.size == submitted and @model.receipts.size == submitted
   expect cluster.servers.all(server => server.disk.epoch.base == @boundary)
   @check_tables(cluster)
+}
+
+// Only canceled work is redone, and from its third run on, a submission has an epoch to itself.
+fn Audit.start(edit self, cluster: Cluster, attempt: Attempt) {
+  edit earlier = @epochs_run_in.get_or_insert(attempt.submission.id, [])
+  expect earlier.all(epoch => cluster.coordinator.log.outcomes[epoch] == :canceled)
+  expect attempt.cancels == earlier.size and attempt.is_alone == (earlier.size >= 2)
+  earlier.push(attempt.epoch)
+
+  if attempt.is_alone { @solo_epochs.add(attempt.epoch) }
+  @started.get_or_insert(attempt.epoch, []).push(attempt.submission)
+  if @solo_epochs.has(attempt.epoch) { expect @started[attempt.epoch].size == 1 }
 }
 
 fn Audit.commit(edit self, epoch: Int) {

@@ -4,7 +4,7 @@ import ./epochs { EpochLog }
 import ./protocol { CancelReason, Order, Outbox, Policy, Report, Stage, Status }
 
 // What the coordinator knows about one server in the current stage.
-data Peer { has_finished: Bool = false, silent_since: Duration }
+data Peer { has_finished: Bool = false, has_offender: Bool = false, silent_since: Duration }
 
 pub type Coordinator {
   policy: Policy,
@@ -13,6 +13,9 @@ pub type Coordinator {
   stage_began: Duration = 0s,
   next_send: Duration = 0s,
   peers: List<Peer>,
+  next_solo_server: Size = 0,
+  // This is none from when a shared epoch begins until it commits.
+  solo_turn_ends: Duration? = none,
 }
 
 pub fn Coordinator.new(server_count: Size, policy: Policy) -> Coordinator {
@@ -24,10 +27,10 @@ pub fn Coordinator.new(server_count: Size, policy: Policy) -> Coordinator {
 }
 
 table goal(stage: Stage) -> Status {
-  :roll_back => :waiting
-  :work      => :working
-  :close     => :closed
-  :vote      => :voted
+  :roll_back              => :waiting
+  :work or :work_alone(_) => :working
+  :close                  => :closed
+  :vote                   => :voted
 }
 
 pub fn Coordinator.receive(edit self, report: Report, now: Duration, edit out: Outbox) {
@@ -36,7 +39,10 @@ pub fn Coordinator.receive(edit self, report: Report, now: Duration, edit out: O
 
   edit peer = @peers[report.server]
   peer.silent_since = now
-  if report.status == goal(@stage) { peer.has_finished = true }
+  if report.status == goal(@stage) {
+    peer.has_finished = true
+    peer.has_offender = report.has_offender
+  }
 }
 
 pub fn Coordinator.tick(edit self, now: Duration, edit out: Outbox) {
@@ -65,15 +71,43 @@ fn Coordinator.silent_server(self, now: Duration) -> Size? {
 
 fn Coordinator.advance(edit self, now: Duration, edit out: Outbox) {
   match @stage {
-    :roll_back => @begin(:work, now)
+    :roll_back => @begin_shared_work(now)
     :work => if now - @stage_began >= @policy.epoch_length { @begin(:close, now) }
+    :work_alone(_) => @begin(:close, now)
     :close => @begin(:vote, now)
     :vote => {
       out.events.push(:committed(@log.open.number))
       @log.decide(:committed)
-      @begin(:work, now)
+      @begin_next_work(now)
     }
   }
+}
+
+// After each shared epoch, repeat offenders get one slice of time for epochs of their own, and the
+// servers take turns. So neither kind of work can starve the other.
+fn Coordinator.begin_next_work(edit self, now: Duration) {
+  turn_ends = @solo_turn_ends else (now + @policy.epoch_length)
+  if now < turn_ends and @server_with_offender() is some(server) {
+    @solo_turn_ends = turn_ends
+    @next_solo_server = server + 1
+    @begin(:work_alone(server), now)
+  } else {
+    @begin_shared_work(now)
+  }
+}
+
+fn Coordinator.begin_shared_work(edit self, now: Duration) {
+  @solo_turn_ends = none
+  @begin(:work, now)
+}
+
+fn Coordinator.server_with_offender(self) -> Size? {
+  for offset in 0..@peers.size {
+    server = (@next_solo_server + offset) % @peers.size
+    if @peers[server].has_offender { return server }
+  }
+
+  none
 }
 
 fn Coordinator.cancel(edit self, reason: CancelReason, now: Duration, edit out: Outbox) {

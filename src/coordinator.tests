@@ -71,3 +71,38 @@ test "a restart keeps what was committed, and cancels the open epoch" {
   expect out.events == [:canceled(2, :coordinator_restarted)]
   expect coordinator.log.open == Epoch { number: 3, base: 1 } and coordinator.stage == :roll_back
 }
+
+// Answers each order a millisecond later, for two servers that always have a repeat offender.
+// Returns the kind of work that each epoch was given.
+fn turns_taken(epochs: Size) -> List<Stage> {
+  var coordinator = Coordinator(2, Policy { epoch_length: 9ms }), out = Outbox {}
+  var turns = List<Stage>(), now = 0s
+  while turns.size < epochs {
+    (epoch, stage) = (coordinator.log.open.number, coordinator.stage)
+    if turns.size < epoch { turns.push(stage) }
+    now += 1ms
+    for server in 0..2 {
+      coordinator.receive(
+        Report { server, epoch, status: goal(stage), has_offender: true },
+        now,
+        edit out,
+      )
+    }
+
+    coordinator.tick(now, edit out)
+  }
+
+  turns
+}
+
+test "repeat offenders and shared work take turns, and so do the servers" {
+  expect turns_taken(7) == [
+    :work,
+    :work_alone(0),
+    :work_alone(1),
+    :work_alone(0),
+    :work,
+    :work_alone(1),
+    :work_alone(0),
+  ]
+}

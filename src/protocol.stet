@@ -9,9 +9,10 @@ pub type Node = coordinator | server(ServerId)
 // An epoch's stages, in order. The coordinator moves on when every server has finished one.
 pub type Stage =
   | roll_back  // Only after a cancel: return to the boundary, and start nothing yet.
-  | work       // Run submissions, for one slice of time.
-  | close      // Start no more, and wait until your writes to other servers have arrived.
-  | vote       // Save the epoch's work to disk, and promise that you can commit it.
+  | work  // Run submissions, for one slice of time.
+  | work_alone(ServerId)  // In place of `work`: this server runs one repeat offender.
+  | close  // Start no more, and wait until your writes to other servers have arrived.
+  | vote  // Save the epoch's work to disk, and promise that you can commit it.
 
 // There's no message for a commit or a cancel. The next epoch's base says which one happened.
 pub data Order { epoch: Epoch, stage: Stage }
@@ -19,7 +20,7 @@ pub data Order { epoch: Epoch, stage: Stage }
 // How far a server has got in its epoch.
 pub type Status = waiting | working | closing | closed | voted | lost_work
 
-pub data Report { server: ServerId, epoch: EpochNumber, status: Status }
+pub data Report { server: ServerId, epoch: EpochNumber, status: Status, has_offender: Bool = false }
 
 // A row on its way to the server that keeps it. `sequence` counts the sender's writes in the epoch.
 pub data Write { sender: ServerId, epoch: Epoch, sequence: Size, row: Row }
@@ -37,9 +38,18 @@ pub type Message = to_server(ServerId, ServerMessage) | to_coordinator(Report) |
 
 pub type CancelReason = lost_work(ServerId) | silent(ServerId) | coordinator_restarted
 
+// One run of a submission. `cancels` counts its earlier runs, which were all in canceled epochs.
+pub data Attempt {
+  server: ServerId,
+  epoch: EpochNumber,
+  submission: Submission,
+  cancels: Int,
+  is_alone: Bool,
+}
+
 // What a node has just done. This is for whoever is watching, and no node reads it.
 pub type Event =
-  | started(ServerId, EpochNumber, Submission)
+  | started(Attempt)
   | voted(ServerId, EpochNumber)
   | committed(EpochNumber)
   | canceled(EpochNumber, CancelReason)

@@ -2,7 +2,7 @@
 // receipts in a batch, apart from what's committed. The batch is committed or dropped as a whole.
 import ./epochs { Epoch, first_epoch }
 import ./inbox { Inbox }
-import ./protocol { Order, Outbox, Policy, Receipt, Report, ServerMessage, Status, Write }
+import ./protocol { Attempt, Order, Outbox, Policy, Receipt, Report, ServerMessage, Status, Write }
 import ./records { EpochNumber, Row, RowKey, ServerId, Submission, SubmissionId, Table }
 
 pub data Batch { table: Table = Table(), receipts: Map<SubmissionId, Receipt> = Map() }
@@ -12,6 +12,9 @@ pub data Disk {
   epoch: Epoch = first_epoch,
   committed: Batch = Batch {},  // The work of every committed epoch, up to `epoch.base`.
   voted_for: Batch? = none,     // This epoch's work, once the server has voted.
+  // How often each uncommitted submission has been started. It's noted first, and is never rolled
+  // back, so a submission that crashes the server is still counted.
+  attempts: Map<SubmissionId, Int> = Map(),
 }
 
 data PendingWrite { owner: ServerId, write: Write, next_send: Duration = 0s }
@@ -19,6 +22,7 @@ data PendingWrite { owner: ServerId, write: Write, next_send: Duration = 0s }
 // What a crash destroys.
 data Memory {
   status: Status = :waiting,
+  is_shared_epoch: Bool = false,
   inbox: Inbox = Inbox(),
   batch: Batch = Batch {},
   writes_sent: Size = 0,
@@ -47,7 +51,7 @@ pub fn Server.receive(edit self, message: ServerMessage, edit out: Outbox) {
 }
 
 pub fn Server.tick(edit self, now: Duration, edit out: Outbox) {
-  if @memory.status == :working {
+  if @memory.status == :working and @memory.is_shared_epoch {
     for submission in @memory.inbox.take_ready() { @run(submission, edit out) }
   }
 
@@ -65,9 +69,15 @@ fn Server.accept(edit self, submission: Submission, edit out: Outbox) {
   if @disk.committed.receipts.get(submission.id) is some(receipt) {
     out.messages.push(:to_desk(receipt))
   } else if not @holds_receipt(submission.id) {
-    @memory.inbox.add(submission)
+    @enqueue(submission)
   }
 }
+
+fn Server.enqueue(edit self, submission: Submission) {
+  @memory.inbox.add(submission, @attempts_at(submission.id))
+}
+
+fn Server.attempts_at(self, id: SubmissionId) -> Int { @disk.attempts.get(id) else 0 }
 
 fn Server.holds_receipt(self, id: SubmissionId) -> Bool {
   @memory.batch.receipts.has(id) or (@disk.voted_for is some(batch) and batch.receipts.has(id))
@@ -75,10 +85,14 @@ fn Server.holds_receipt(self, id: SubmissionId) -> Bool {
 
 fn Server.run(edit self, submission: Submission, edit out: Outbox) {
   epoch = @disk.epoch.number
+  cancels = @attempts_at(submission.id)
+  @disk.attempts.increment(submission.id)
+  is_alone = not @memory.is_shared_epoch
+  out.events.push(:started(Attempt { server: @id, epoch, submission, cancels, is_alone }))
+
   change = submission.change(@latest_row(:profile(submission.client)), epoch)
   for row in change.rows { @route(row) }
   @memory.batch.receipts[submission.id] = Receipt { submission, epoch, revision: change.revision }
-  out.events.push(:started(@id, epoch, submission))
 }
 
 // A submission may build on its own epoch's uncommitted work, since the two share one fate.
@@ -123,7 +137,17 @@ fn Server.obey(edit self, order: Order, edit out: Outbox) {
   @catch_up(order.epoch, edit out)
   if order.epoch != @disk.epoch { return }
   match (order.stage, @memory.status) {
-    (:work, :waiting) => @memory.status = :working
+    (:work, :waiting) => {
+      @memory.status = :working
+      @memory.is_shared_epoch = true
+      @memory.inbox.release_retries()
+    }
+    (:work_alone(chosen), :waiting) => {
+      @memory.status = :working
+      if chosen == @id and @memory.inbox.take_offender() is some(offender) {
+        @run(offender, edit out)
+      }
+    }
     (:close, :working) => {
       @memory.status = if @memory.pending_writes.is_empty() { :closed } else { :closing }
     }
@@ -141,7 +165,13 @@ fn Server.vote(edit self, edit out: Outbox) {
 }
 
 fn Server.report(self, edit out: Outbox) {
-  report = Report { server: @id, epoch: @disk.epoch.number, status: @memory.status }
+  report = Report {
+    server: @id,
+    epoch: @disk.epoch.number,
+    status: @memory.status,
+    has_offender: @memory.inbox.has_offender(),
+  }
+
   out.messages.push(:to_coordinator(report))
 }
 
@@ -152,10 +182,10 @@ fn Server.catch_up(edit self, epoch: Epoch, edit out: Outbox) {
   voted_for = @disk.voted_for.take()
   if epoch.base == @disk.epoch.number {
     batch = voted_for else panic("an epoch was committed without this server's vote")
-    commit(batch, edit @disk.committed, edit out)
+    @disk.commit(batch, edit out)
   } else {
     batch = voted_for else @memory.batch
-    for _, receipt in batch.receipts { @memory.inbox.add(receipt.submission) }
+    for _, receipt in batch.receipts { @enqueue(receipt.submission) }
     out.events.push(:rolled_back(@id, @disk.epoch.base))
   }
 
@@ -164,10 +194,11 @@ fn Server.catch_up(edit self, epoch: Epoch, edit out: Outbox) {
 }
 
 // Adds a batch to what's committed, and releases its receipts.
-fn commit(batch: Batch, edit committed: Batch, edit out: Outbox) {
-  committed.table.put_all(batch.table)
+fn Disk.commit(edit self, batch: Batch, edit out: Outbox) {
+  @committed.table.put_all(batch.table)
   for id, receipt in batch.receipts {
-    committed.receipts[id] = receipt
+    @committed.receipts[id] = receipt
+    @attempts.swap_remove(id)
     out.messages.push(:to_desk(receipt))
   }
 }

@@ -85,3 +85,18 @@ test "a write from a canceled epoch is ignored, and one from the open epoch is k
   expect server.hear(:write(late)) == []
   expect server.latest_row(:profile(0)) == row
 }
+
+test "a submission that was lost in two crashes waits for an epoch of its own" {
+  var server = having_run(upload)
+  for number in 2..=3 {
+    server.crash()
+    _ = server.hear(:submit(upload))
+    _ = server.follow(Epoch { number, base: 0 }, [:roll_back, :work])
+    expect server.holds_receipt(upload.id) == (number == 2)
+  }
+
+  chosen = each(0, 1)
+  _ = server.follow(Epoch { number: 4, base: 0 }, [:work_alone(chosen)])
+  _ = server.hear(:submit(new_phone))
+  expect server.holds_receipt(upload.id) == (chosen == 0) and not server.holds_receipt(new_phone.id)
+}

@@ -68,7 +68,7 @@ pub fn Audit.watch(edit self, cluster: Cluster, events: [Event]) {
         @received.add(receipt.submission.id)
       }
       :restarted(_) => @check_tables(cluster)
-      :voted(_, _) | :canceled(_, _) | :crashed(_) => {}
+      :voted(_, _) | :canceled(_, _) | :ran_out_of_memory(_, _) | :crashed(_) => {}
     }
   }
 }

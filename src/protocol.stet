@@ -1,7 +1,7 @@
 // What the nodes say to each other. Any message may be lost, late, repeated or out of order, so its
 // sender repeats it until it's answered, and handling it twice does no harm.
 import ./epochs { Epoch }
-import ./records { EpochNumber, Row, ServerId, Submission }
+import ./records { EpochNumber, Row, ServerId, Submission, SubmissionId }
 
 // The nodes that can crash.
 pub type Node = coordinator | server(ServerId)
@@ -55,6 +55,7 @@ pub type Event =
   | canceled(EpochNumber, CancelReason)
   | rolled_back(ServerId, boundary: EpochNumber)
   | received(Receipt)
+  | ran_out_of_memory(ServerId, SubmissionId)
   | crashed(Node)
   | restarted(Node)
 

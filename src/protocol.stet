@@ -45,6 +45,7 @@ pub data Attempt {
   submission: Submission,
   cancels: Int,
   is_alone: Bool,
+  servers_changed: Size,
 }
 
 // What a node has just done. This is for whoever is watching, and no node reads it.

@@ -67,6 +67,12 @@ pub fn Submission.home(self, server_count: Size) -> ServerId {
 // All that one submission writes.
 pub data Change { revision: Size, rows: List<Row> }
 
+pub fn Change.servers_changed(self, server_count: Size) -> Size {
+  var owners = List<ServerId>()
+  for row in @rows { owners.push_unique(row.key().owner(server_count)) }
+  owners.size
+}
+
 // `current` is the row that has the client's profile, or none for a new client.
 pub fn Submission.change(self, current: Row?, epoch: EpochNumber) -> Change {
   var profile = Profile {}, revision: Size = 1

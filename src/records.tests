@@ -49,3 +49,8 @@ test "writes give the same table in reverse, and when they're repeated" (request
   table.put_all(table_of(rows[..rows.size / 2]))
   expect table == table_of(rows)
 }
+
+test "a server that gets several of a change's rows counts once" {
+  change = Submission { id: 0, client: 7, request: :upload(:wages) }.change(none, 1)
+  expect [1, 2, 3, 9].map(count => change.servers_changed(count)) == [1, 2, 3, 3]
+}

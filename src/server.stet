@@ -87,12 +87,19 @@ fn Server.run(edit self, submission: Submission, edit out: Outbox) {
   epoch = @disk.epoch.number
   cancels = @attempts_at(submission.id)
   @disk.attempts.increment(submission.id)
-  is_alone = not @memory.is_shared_epoch
-  out.events.push(:started(Attempt { server: @id, epoch, submission, cancels, is_alone }))
 
   change = submission.change(@latest_row(:profile(submission.client)), epoch)
   for row in change.rows { @route(row) }
   @memory.batch.receipts[submission.id] = Receipt { submission, epoch, revision: change.revision }
+
+  out.events.push(:started(Attempt {
+    server: @id,
+    epoch,
+    submission,
+    cancels,
+    is_alone: not @memory.is_shared_epoch,
+    servers_changed: change.servers_changed(@server_count),
+  }))
 }
 
 // A submission may build on its own epoch's uncommitted work, since the two share one fate.

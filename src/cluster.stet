@@ -90,7 +90,7 @@ fn Cluster.deliver(edit self, message: Message) {
       @coordinator.receive(report, @now, edit out)
     }
     :to_server(id, content) => if @is_up(:server(id)) { @servers[id].receive(content, edit out) }
-    :to_desk(receipt) => @desk.receive(receipt, edit out)
+    :to_desk(content) => @desk.receive(content, edit out)
   }
 
   @dispatch(out)

@@ -18,9 +18,11 @@ pub type Inbox {
 
 pub fn Inbox.new() -> Inbox { Inbox {} }
 
+pub fn Inbox.has(self, id: SubmissionId) -> Bool { @ids.has(id) }
+
 // `cancels` counts the canceled epochs that it has run in. Does nothing if it's already waiting.
 pub fn Inbox.add(edit self, submission: Submission, cancels: Int) {
-  if @ids.has(submission.id) { return }
+  if @has(submission.id) { return }
   @ids.add(submission.id)
   if cancels >= offender_cancels {
     @offenders.push_back(submission)

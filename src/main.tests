@@ -13,15 +13,15 @@ const small_run_output = """
      0.056s  rollback  server 0 is back at the end of epoch 0
      0.058s  redo      #1 in epoch 2, try 2
      0.114s  commit    epoch 2, with 1 submission
-     0.115s  redo      #2 in epoch 3, try 2
-     0.116s  receipt   #1 from epoch 2, client 1, revision 1: upload a W-2
+     0.116s  redo      #2 in epoch 3, try 2
+     0.117s  receipt   #1 from epoch 2, client 1, revision 1: upload a W-2
      0.171s  commit    epoch 3, with 1 submission
      0.172s  redo      #3 in epoch 4, try 2
      0.173s  receipt   #2 from epoch 3, client 1, revision 2: attach the latest upload
-     0.228s  commit    epoch 4, with 1 submission
-     0.231s  receipt   #3 from epoch 4, client 1, revision 3: attach the latest upload
+     0.229s  commit    epoch 4, with 1 submission
+     0.232s  receipt   #3 from epoch 4, client 1, revision 3: attach the latest upload
 
-  Receipts     3 in 231ms of simulated time
+  Receipts     3 in 232ms of simulated time
   Epochs       3 committed (0 for a repeat offender), 1 canceled
   Crashes      1
   Redone work  3 extra runs of 3 submissions

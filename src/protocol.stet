@@ -34,7 +34,13 @@ pub type ServerMessage =
   | write(Write)
   | written(epoch: EpochNumber, sequence: Size)
 
-pub type Message = to_server(ServerId, ServerMessage) | to_coordinator(Report) | to_desk(Receipt)
+// `in_hand` answers a repeat of a submission that's still waiting. It promises nothing.
+pub type DeskMessage = receipt(Receipt) | in_hand(SubmissionId)
+
+pub type Message =
+  | to_server(ServerId, ServerMessage)
+  | to_coordinator(Report)
+  | to_desk(DeskMessage)
 
 pub type CancelReason = lost_work(ServerId) | silent(ServerId) | coordinator_restarted
 

@@ -67,8 +67,10 @@ pub fn Server.restart(edit self, edit out: Outbox) {
 // A submission is sent until its receipt arrives, so this one may have run already.
 fn Server.accept(edit self, submission: Submission, edit out: Outbox) {
   if @disk.committed.receipts.get(submission.id) is some(receipt) {
-    out.messages.push(:to_desk(receipt))
-  } else if not @holds_receipt(submission.id) {
+    out.messages.push(:to_desk(:receipt(receipt)))
+  } else if @holds_receipt(submission.id) or @memory.inbox.has(submission.id) {
+    out.messages.push(:to_desk(:in_hand(submission.id)))
+  } else {
     @enqueue(submission)
   }
 }
@@ -206,6 +208,6 @@ fn Disk.commit(edit self, batch: Batch, edit out: Outbox) {
   for id, receipt in batch.receipts {
     @committed.receipts[id] = receipt
     @attempts.swap_remove(id)
-    out.messages.push(:to_desk(receipt))
+    out.messages.push(:to_desk(:receipt(receipt)))
   }
 }

@@ -26,7 +26,11 @@ fn Server.crash(edit self) {
 }
 
 fn receipts_in(messages: [Message]) -> List<Receipt> {
-  messages.filter_map(message => if message is :to_desk(receipt) { some(receipt) } else { none })
+  messages.filter_map(message => if message is :to_desk(:receipt(receipt)) {
+    some(receipt)
+  } else {
+    none
+  })
 }
 
 fn having_run(submission: Submission) -> Server {
@@ -38,10 +42,10 @@ fn having_run(submission: Submission) -> Server {
 
 test "a receipt is held until the commit, even through a crash, and a repeat gets the same one" {
   var server = having_run(new_phone)
-  expect server.hear(:submit(new_phone)) == []
+  expect server.hear(:submit(new_phone)) == [:to_desk(:in_hand(new_phone.id))]
   expect receipts_in(server.follow(first_epoch, [:close, :vote])) == []
   if each(false, true) { server.crash() }
-  expect server.hear(:submit(new_phone)) == []
+  expect server.hear(:submit(new_phone)) == [:to_desk(:in_hand(new_phone.id))]
 
   receipt = Receipt { submission: new_phone, epoch: 1, revision: 1 }
   expect receipts_in(server.follow(after_commit, [:work])) == [receipt]

@@ -5,6 +5,8 @@ import ./records { EpochNumber }
 // `base` is the boundary that the epoch starts from: the last one that was committed before it.
 pub data Epoch { number: EpochNumber, base: EpochNumber }
 
+pub fn Epoch.follows_a_cancel(self) -> Bool { @number - 1 != @base }
+
 // Epoch 0 stands for the empty tables that every server starts with, and counts as committed.
 pub const first_epoch = Epoch { number: 1, base: 0 }
 

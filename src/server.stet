@@ -195,9 +195,9 @@ fn Server.catch_up(edit self, epoch: Epoch, edit out: Outbox) {
   } else {
     batch = voted_for else @memory.batch
     for _, receipt in batch.receipts { @enqueue(receipt.submission) }
-    out.events.push(:rolled_back(@id, @disk.epoch.base))
   }
 
+  if epoch.follows_a_cancel() { out.events.push(:rolled_back(@id, epoch.base)) }
   @disk.epoch = epoch
   @memory = Memory { inbox: replace(edit @memory.inbox, Inbox()) }
 }

@@ -104,3 +104,12 @@ test "a submission that was lost in two crashes waits for an epoch of its own" {
   _ = server.hear(:submit(new_phone))
   expect server.holds_receipt(upload.id) == (chosen == 0) and not server.holds_receipt(new_phone.id)
 }
+
+test "a server that was down for a commit and then a cancel catches up with both" {
+  var server = having_run(new_phone), out = Outbox {}
+  _ = server.follow(first_epoch, [:close, :vote])
+  server.crash()
+  server.receive(:order(Order { epoch: Epoch { number: 3, base: 1 }, stage: :roll_back }), edit out)
+  expect receipts_in(out.messages) == [Receipt { submission: new_phone, epoch: 1, revision: 1 }]
+  expect out.events == [:rolled_back(0, 1)]
+}

@@ -113,7 +113,7 @@ fn Audit.check_tables(self, cluster: Cluster) {
 // A server that hasn't heard of a commit yet still has that epoch's rows beside its vote.
 fn is_on_a_disk(cluster: Cluster, document: Document) -> Bool {
   key = RowKey.document(document.id)
-  cluster.coordinator.log.is_committed(document.epoch) and cluster.servers.any(server => {
+  cluster.coordinator.log.outcomes[document.epoch] == :committed and cluster.servers.any(server => {
     row = server.disk.committed.table.get(key) else server.disk.voted_for?.table.get(key)
     row?.content == Content.document(document)
   })

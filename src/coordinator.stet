@@ -1,6 +1,6 @@
 // The coordinator's rules: lead the servers through each epoch's stages, and then commit the epoch
 // if all of them vote for it. Times are measured from the start of the run.
-import ./epochs { EpochLog }
+import ./epochs { EpochLog, Outcome }
 import ./protocol { CancelReason, Order, Outbox, Policy, Report, Stage, Status }
 
 // What the coordinator knows about one server in the current stage.
@@ -16,6 +16,17 @@ pub type Coordinator {
   next_solo_server: Size = 0,
   // This is none from when a shared epoch begins until it commits.
   solo_turn_ends: Duration? = none,
+}
+
+pub spec fn Coordinator.server_count(self) -> Int { @peers.size }
+
+pub spec fn Coordinator.has_vote_from(self, server: Int) -> Bool {
+  @stage == :vote and 0 <= server < @peers.size and @peers[server].has_finished
+}
+
+// The log has gained just this outcome, and no vote carries over to the next epoch.
+pub spec fn Coordinator.has_decided(self, before: Coordinator, outcome: Outcome) -> Bool {
+  @log.outcomes == before.log.outcomes + [outcome] and @stage != :vote
 }
 
 pub fn Coordinator.new(server_count: Size, policy: Policy) -> Coordinator {
@@ -34,6 +45,22 @@ table goal(stage: Stage) -> Status {
 }
 
 pub fn Coordinator.receive(edit self, report: Report, now: Duration, edit out: Outbox) {
+  claim @server_count() == old @server_count()
+
+  // A report of lost work always cancels the open epoch, and no other report decides anything.
+  claim if report.status == :lost_work and report.epoch == old @log.open.number {
+    @has_decided(old self, :canceled)
+  } else {
+    @log == old @log
+  }
+
+  // Only a server's own vote for the open epoch is counted.
+  claim every server in 0..@server_count() {
+    if @has_vote_from(server) and not (old self).has_vote_from(server) {
+      report.server == server and report.status == :voted and report.epoch == @log.open.number
+    }
+  }
+
   if report.epoch != @log.open.number { return }
   if report.status == :lost_work { return @cancel(:lost_work(report.server), now, edit out) }
 
@@ -46,6 +73,25 @@ pub fn Coordinator.receive(edit self, report: Report, now: Duration, edit out: O
 }
 
 pub fn Coordinator.tick(edit self, now: Duration, edit out: Outbox) {
+  claim @server_count() == old @server_count()
+
+  // An epoch is committed exactly when every server's vote is in.
+  claim if every server in 0..@server_count() { (old self).has_vote_from(server) }
+      and old @stage == :vote {
+    @has_decided(old self, :committed)
+  } else {
+    @log == old @log or @has_decided(old self, :canceled)
+  }
+
+  claim every server in 0..@server_count() {
+    if @has_vote_from(server) { (old self).has_vote_from(server) }
+  }
+
+  claim every message in out.messages {
+    (old out.messages).has(message)
+      or (message is :to_server(_, :order(order)) and order.epoch == @log.open)
+  }
+
   if @peers.all(peer => peer.has_finished) {
     @advance(now, edit out)
   } else if @silent_server(now) is some(server) {
@@ -57,6 +103,8 @@ pub fn Coordinator.tick(edit self, now: Duration, edit out: Outbox) {
 
 // The votes were only in memory, so the open epoch can't be committed.
 pub fn Coordinator.restart(edit self, now: Duration, edit out: Outbox) {
+  claim @has_decided(old self, :canceled) and @server_count() == old @server_count()
+
   self = Coordinator { ..Coordinator(@peers.size, @policy), log: @log }
   @cancel(:coordinator_restarted, now, edit out)
 }

@@ -15,15 +15,26 @@ pub type Outcome = committed | canceled
 // `outcomes` is indexed by epoch. A canceled epoch's number is never used again, so a message that
 // outlives it can't be mistaken for a new one.
 pub type EpochLog { pub readonly outcomes: List<Outcome>, pub readonly open: Epoch }
+  claim @open.number == @outcomes.size and has_opened(@outcomes, @open)
+
+// In the claims, a `history` is the log's outcomes. The servers never see it.
+pub spec fn is_committed(history: [Outcome], number: Int) -> Bool {
+  0 <= number < history.size and history[number] == :committed
+}
+
+// The coordinator has opened this epoch, and its base really is the last commit before it.
+pub spec fn has_opened(history: [Outcome], epoch: Epoch) -> Bool {
+  epoch.base < epoch.number <= history.size
+    and is_committed(history, epoch.base)
+    and every number in epoch.base + 1..epoch.number { not is_committed(history, number) }
+}
 
 pub fn EpochLog.new() -> EpochLog { EpochLog { outcomes: [:committed], open: first_epoch } }
 
-pub fn EpochLog.is_committed(self, number: Int) -> Bool {
-  0 <= number < @outcomes.size and @outcomes[number] == :committed
-}
-
 // Ends the open epoch, and opens the next.
 pub fn EpochLog.decide(edit self, outcome: Outcome) {
+  claim @outcomes == old @outcomes + [outcome]
+
   base = if outcome == :committed { @open.number } else { @open.base }
   @outcomes.push(outcome)
   @open = Epoch { number: @outcomes.size, base }
@@ -33,5 +44,5 @@ test "an epoch starts from the last one that was committed" {
   var log = EpochLog()
   for outcome in [Outcome.committed, :canceled, :canceled] { log.decide(outcome) }
   expect log.open == Epoch { number: 4, base: 1 }
-  expect [0, 1, 2, 3, 4].filter(number => log.is_committed(number)) == [0, 1]
+  expect log.outcomes == [:committed, :committed, :canceled, :canceled]
 }

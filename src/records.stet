@@ -46,6 +46,14 @@ pub fn Row.key(self) -> RowKey {
   }
 }
 
+// The document that a row holds or refers to.
+pub spec fn Row.document(self) -> Document? {
+  match @content {
+    :profile(profile) => profile.latest
+    :document(document) | :checklist_item(_, document) => document
+  }
+}
+
 // Each row is kept by one server. A client's rows are spread out, so most submissions span several.
 pub fn RowKey.owner(self, server_count: Size) -> ServerId {
   require server_count > 0
@@ -75,6 +83,13 @@ pub fn Change.servers_changed(self, server_count: Size) -> Size {
 
 // `current` is the row that has the client's profile, or none for a new client.
 pub fn Submission.change(self, current: Row?, epoch: EpochNumber) -> Change {
+  // It refers only to a new document, or to the one that the profile already named.
+  claim every row in result.rows {
+    if row.document() is some(document) {
+      document.epoch == epoch or (current is some(before) and before.document() == document)
+    }
+  }
+
   var profile = Profile {}, revision: Size = 1
   if current is some(row) {
     :profile(found) = row.content else panic("a profile's key holds another kind of row")
@@ -109,11 +124,17 @@ pub fn Table.get(self, key: RowKey) -> Row? { @rows.get(key) }
 
 // The highest revision wins, so writes may arrive twice or out of order, and need no locks.
 pub fn Table.put(edit self, row: Row) {
+  claim every key, kept in @rows { kept == row or (old @rows).get(key) == kept }
+
   key = row.key()
   if @rows.get(key) is some(current) and current.revision >= row.revision { return }
   @rows[key] = row
 }
 
 pub fn Table.put_all(edit self, other: Table) {
+  claim every key, kept in @rows {
+    (old @rows).get(key) == kept or any _, row in other.rows { row == kept }
+  }
+
   for _, row in other.rows { @put(row) }
 }

@@ -1,9 +1,14 @@
 // An intake server's rules. It runs submissions with no vote of their own, and keeps their rows and
 // receipts in a batch, apart from what's committed. The batch is committed or dropped as a whole.
-import ./epochs { Epoch, first_epoch }
+import ./epochs { Epoch, Outcome, first_epoch, has_opened, is_committed }
 import ./inbox { Inbox }
 import ./protocol { Attempt, Order, Outbox, Policy, Receipt, Report, ServerMessage, Status, Write }
 import ./records { EpochNumber, Row, RowKey, ServerId, Submission, SubmissionId, Table }
+import ./soundness {
+  is_sound_for_server, is_sound_message, is_sound_row, is_sound_write, may_rely_on, voter,
+}
+
+part server_invariant
 
 pub data Batch { table: Table = Table(), receipts: Map<SubmissionId, Receipt> = Map() }
 
@@ -15,6 +20,7 @@ pub data Disk {
   // How often each uncommitted submission has been started. It's noted first, and is never rolled
   // back, so a submission that crashes the server is still counted.
   attempts: Map<SubmissionId, Int> = Map(),
+  merged_epochs: ProofOnly<List<EpochNumber>> = proof_only([0]),  // Those that are in `committed`.
 }
 
 data PendingWrite { owner: ServerId, write: Write, next_send: Duration = 0s }
@@ -42,6 +48,12 @@ pub fn Server.new(id: ServerId, server_count: Size, policy: Policy) -> Server {
 }
 
 pub fn Server.receive(edit self, message: ServerMessage, edit out: Outbox) {
+  claim every history: List<Outcome> {
+    if is_sound_for_server(history, message) {
+      is_sound_step(history, old self, old out, self, out)
+    }
+  }
+
   match message {
     :submit(submission) => @accept(submission, edit out)
     :order(order) => @obey(order, edit out)
@@ -51,8 +63,16 @@ pub fn Server.receive(edit self, message: ServerMessage, edit out: Outbox) {
 }
 
 pub fn Server.tick(edit self, now: Duration, edit out: Outbox) {
+  claim every history: List<Outcome> { is_sound_step(history, old self, old out, self, out) }
+
   if @memory.status == :working and @memory.is_shared_epoch {
-    for submission in @memory.inbox.take_ready() { @run(submission, edit out) }
+    for submission in @memory.inbox.take_ready() {
+      invariant every history: List<Outcome> {
+        is_sound_step(history, old self, old out, self, out)
+      }
+
+      @run(submission, edit out)
+    }
   }
 
   @send_writes(now, edit out)
@@ -60,12 +80,16 @@ pub fn Server.tick(edit self, now: Duration, edit out: Outbox) {
 
 // A server that hasn't voted may have lost rows that others rely on, so it now never will.
 pub fn Server.restart(edit self, edit out: Outbox) {
+  claim every history: List<Outcome> { is_sound_step(history, old self, old out, self, out) }
+
   @memory = Memory { status: if @disk.voted_for is none { :lost_work } else { :voted } }
   @report(edit out)
 }
 
 // A submission is sent until its receipt arrives, so this one may have run already.
 fn Server.accept(edit self, submission: Submission, edit out: Outbox) {
+  claim every history: List<Outcome> { is_sound_step(history, old self, old out, self, out) }
+
   if @disk.committed.receipts.get(submission.id) is some(receipt) {
     out.messages.push(:to_desk(:receipt(receipt)))
   } else if @holds_receipt(submission.id) or @memory.inbox.has(submission.id) {
@@ -86,12 +110,19 @@ fn Server.holds_receipt(self, id: SubmissionId) -> Bool {
 }
 
 fn Server.run(edit self, submission: Submission, edit out: Outbox) {
+  claim every history: List<Outcome> { is_sound_step(history, old self, old out, self, out) }
+
   epoch = @disk.epoch.number
   cancels = @attempts_at(submission.id)
   @disk.attempts.increment(submission.id)
 
   change = submission.change(@latest_row(:profile(submission.client)), epoch)
-  for row in change.rows { @route(row) }
+  for row in change.rows {
+    invariant every history: List<Outcome> { is_sound_step(history, old self, old out, self, out) }
+
+    @route(row)
+  }
+
   @memory.batch.receipts[submission.id] = Receipt { submission, epoch, revision: change.revision }
 
   out.events.push(:started(Attempt {
@@ -110,6 +141,12 @@ fn Server.latest_row(self, key: RowKey) -> Row? {
 }
 
 fn Server.route(edit self, row: Row) {
+  claim every history: List<Outcome> {
+    if (old self).is_sound(history) and is_sound_row(history, @disk.epoch.number, row) {
+      @is_sound(history)
+    }
+  }
+
   owner = row.key().owner(@server_count)
   if owner == @id { return @memory.batch.table.put(row) }
 
@@ -119,6 +156,8 @@ fn Server.route(edit self, row: Row) {
 }
 
 fn Server.send_writes(edit self, now: Duration, edit out: Outbox) {
+  claim every history: List<Outcome> { is_sound_step(history, old self, old out, self, out) }
+
   for _, edit pending in @memory.pending_writes {
     if now < pending.next_send { continue }
     out.messages.push(:to_server(pending.owner, :write(pending.write)))
@@ -127,6 +166,10 @@ fn Server.send_writes(edit self, now: Duration, edit out: Outbox) {
 }
 
 fn Server.store(edit self, write: Write, edit out: Outbox) {
+  claim every history: List<Outcome> {
+    if is_sound_write(history, write) { is_sound_step(history, old self, old out, self, out) }
+  }
+
   @catch_up(write.epoch, edit out)
   if write.epoch != @disk.epoch or @memory.status is :voted | :lost_work { return }
   @memory.batch.table.put(write.row)
@@ -134,6 +177,8 @@ fn Server.store(edit self, write: Write, edit out: Outbox) {
 }
 
 fn Server.confirm_write(edit self, epoch: EpochNumber, sequence: Size, edit out: Outbox) {
+  claim every history: List<Outcome> { is_sound_step(history, old self, old out, self, out) }
+
   if epoch != @disk.epoch.number { return }
   @memory.pending_writes.swap_remove(sequence)
   if @memory.status == :closing and @memory.pending_writes.is_empty() {
@@ -143,6 +188,10 @@ fn Server.confirm_write(edit self, epoch: EpochNumber, sequence: Size, edit out:
 }
 
 fn Server.obey(edit self, order: Order, edit out: Outbox) {
+  claim every history: List<Outcome> {
+    if has_opened(history, order.epoch) { is_sound_step(history, old self, old out, self, out) }
+  }
+
   @catch_up(order.epoch, edit out)
   if order.epoch != @disk.epoch { return }
   match (order.stage, @memory.status) {
@@ -168,6 +217,8 @@ fn Server.obey(edit self, order: Order, edit out: Outbox) {
 }
 
 fn Server.vote(edit self, edit out: Outbox) {
+  claim every history: List<Outcome> { is_sound_step(history, old self, old out, self, out) }
+
   @disk.voted_for = replace(edit @memory.batch, Batch {})
   @memory.status = :voted
   out.events.push(:voted(@id, @disk.epoch.number))
@@ -187,14 +238,17 @@ fn Server.report(self, edit out: Outbox) {
 // Moves on if `epoch` is later than the server's own. No epoch in between can have been committed
 // without this server's vote, so the base tells it all that it missed.
 fn Server.catch_up(edit self, epoch: Epoch, edit out: Outbox) {
+  claim every history: List<Outcome> {
+    if has_opened(history, epoch) { is_sound_step(history, old self, old out, self, out) }
+  }
+
   if epoch.number <= @disk.epoch.number { return }
   voted_for = @disk.voted_for.take()
   if epoch.base == @disk.epoch.number {
     batch = voted_for else panic("an epoch was committed without this server's vote")
     @disk.commit(batch, edit out)
   } else {
-    batch = voted_for else @memory.batch
-    for _, receipt in batch.receipts { @enqueue(receipt.submission) }
+    @retry(voted_for else @memory.batch)
   }
 
   if epoch.follows_a_cancel() { out.events.push(:rolled_back(@id, epoch.base)) }
@@ -202,8 +256,31 @@ fn Server.catch_up(edit self, epoch: Epoch, edit out: Outbox) {
   @memory = Memory { inbox: replace(edit @memory.inbox, Inbox()) }
 }
 
+fn Server.retry(edit self, batch: Batch) {
+  claim identical(self, Server {
+    ..old self,
+    memory: Memory { ..old @memory, inbox: @memory.inbox },
+  })
+
+  for _, receipt in batch.receipts { @enqueue(receipt.submission) }
+}
+
 // Adds a batch to what's committed, and releases its receipts.
 fn Disk.commit(edit self, batch: Batch, edit out: Outbox) {
+  claim @merged_epochs == old @merged_epochs + [@epoch.number]
+  claim every history: List<Outcome> {
+    if (old @committed).is_sound(history, @epoch.number)
+        and batch.is_sound(history, @epoch.number) {
+      @committed.is_sound(history, @epoch.number)
+    }
+  }
+
+  claim every message in out.messages {
+    (old out.messages).has(message)
+      or any _, receipt in batch.receipts { message == :to_desk(:receipt(receipt)) }
+  }
+
+  @merged_epochs = proof_only(@merged_epochs + [@epoch.number])
   @committed.table.put_all(batch.table)
   for id, receipt in batch.receipts {
     @committed.receipts[id] = receipt

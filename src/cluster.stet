@@ -3,10 +3,12 @@
 import random
 import ./coordinator { Coordinator }
 import ./desk { Desk }
+import ./epochs { Outcome }
 import ./network { Conditions, Network }
 import ./protocol { Event, Message, Node, Outbox, Policy }
 import ./records { Submission }
 import ./server { Server }
+import ./soundness { is_sound_message, voter }
 
 pub const time_step = 1ms
 
@@ -18,6 +20,25 @@ pub type Cluster {
   pub readonly now: Duration = 0s,
   pub readonly down_until: Map<Node, Duration> = Map(),
   events: List<Event> = [],
+}
+  // These hold after any series of steps and crashes. safety.stet draws the spec's rules from them.
+  claim @coordinator.server_count() == @servers.size
+  claim every id, server in @servers {
+    server.id == id and server.is_sound(@coordinator.log.outcomes)
+  }
+  claim every id, server in @servers {
+    if @coordinator.has_vote_from(id) { server.has_voted(@coordinator.log.open.number) }
+  }
+  claim every packet in @network.packets.items() {
+    is_truthful(@coordinator.log.outcomes, @servers, packet.message)
+  }
+
+// The message is sound, and if it's a vote for the open epoch, that vote is on the server's disk.
+spec fn is_truthful(history: [Outcome], servers: [Server], message: Message) -> Bool {
+  is_sound_message(history, message)
+    and if voter(history, message) is some(id) {
+      0 <= id < servers.size and servers[id].has_voted(history.size)
+    }
 }
 
 pub fn Cluster.new(
@@ -84,6 +105,8 @@ fn Cluster.restart(edit self, node: Node) {
 }
 
 fn Cluster.deliver(edit self, message: Message) {
+  proved require is_truthful(@coordinator.log.outcomes, @servers, message)
+
   var out = Outbox {}
   match message {
     :to_coordinator(report) => if @is_up(:coordinator) {
@@ -108,6 +131,10 @@ fn Cluster.tick(edit self, node: Node) {
 }
 
 fn Cluster.dispatch(edit self, out: Outbox) {
+  proved require every message in out.messages {
+    is_truthful(@coordinator.log.outcomes, @servers, message)
+  }
+
   for message in out.messages { @network.send(message, @now) }
   @events.extend(out.events)
 }

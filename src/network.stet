@@ -17,12 +17,12 @@ pub data Conditions {
 // A duplicate may take this many times as long as a message, so that some outlive their epoch.
 const duplicate_delay_factor = 100
 
-data Packet { arrives: Duration, message: Message }
+pub data Packet { arrives: Duration, message: Message }
 
 pub type Network {
   conditions: Conditions,
   rng: random.Rng,
-  packets: Heap<Packet> = Heap(),
+  pub readonly packets: Heap<Packet> = Heap(),
   pub readonly sent: Size = 0,
   pub readonly lost: Size = 0,
 }
@@ -32,6 +32,11 @@ pub fn Network.new(conditions: Conditions, take rng: random.Rng) -> Network {
 }
 
 pub fn Network.send(edit self, message: Message, now: Duration) {
+  // The network never invents or alters a message. That's all that the safety proofs rely on.
+  claim every packet in @packets.items() {
+    packet.message == message or (old @packets).items().has(packet)
+  }
+
   @sent += 1
   if @rng.below(100) < @conditions.loss_percent {
     @lost += 1
@@ -46,6 +51,11 @@ pub fn Network.send(edit self, message: Message, now: Duration) {
 
 // Removes and returns a message that has arrived by now, if there is one.
 pub fn Network.next_arrival(edit self, now: Duration) -> Message? {
+  claim every packet in @packets.items() { (old @packets).items().has(packet) }
+  claim if result is some(message) {
+    any packet in (old @packets).items() { packet.message == message }
+  }
+
   if (try @packets.peek()).arrives > now { return none }
   (try @packets.pop(arrives_first)).message
 }

@@ -42,6 +42,7 @@ pub type Server {
   pub readonly disk: Disk = Disk {},
   memory: Memory = Memory {},
 }
+  claim every method { @id == old @id }
 
 pub fn Server.new(id: ServerId, server_count: Size, policy: Policy) -> Server {
   Server { id, server_count, policy }

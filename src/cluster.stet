@@ -21,6 +21,10 @@ pub type Cluster {
   pub readonly down_until: Map<Node, Duration> = Map(),
   events: List<Event> = [],
 }
+  // A decision is final: no step or crash changes how an epoch ended.
+  claim every method {
+    (old @coordinator.log.outcomes).is_prefix_of(@coordinator.log.outcomes)
+  }
   // These hold after any series of steps and crashes. safety.stet draws the spec's rules from them.
   claim @coordinator.server_count() == @servers.size
   claim every id, server in @servers {

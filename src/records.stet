@@ -83,10 +83,14 @@ pub fn Change.servers_changed(self, server_count: Size) -> Size {
 
 // `current` is the row that has the client's profile, or none for a new client.
 pub fn Submission.change(self, current: Row?, epoch: EpochNumber) -> Change {
-  // It refers only to a new document, or to the one that the profile already named.
+  // An upload refers to a document of this epoch, and anything else to the profile's latest.
   claim every row in result.rows {
     if row.document() is some(document) {
-      document.epoch == epoch or (current is some(before) and before.document() == document)
+      if @request is :upload(_) {
+        document.epoch == epoch
+      } else {
+        current is some(before) and before.document() == document
+      }
     }
   }
 

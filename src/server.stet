@@ -43,6 +43,12 @@ pub type Server {
   memory: Memory = Memory {},
 }
   claim every method { @id == old @id }
+  // Committed rows and receipts change only when an epoch is merged, so never in a rollback.
+  claim every method {
+    @disk.merged_epochs.size > old @disk.merged_epochs.size
+      or (@disk.merged_epochs == old @disk.merged_epochs
+        and identical(@disk.committed, old @disk.committed))
+  }
 
 pub fn Server.new(id: ServerId, server_count: Size, policy: Policy) -> Server {
   Server { id, server_count, policy }
@@ -83,6 +89,9 @@ pub fn Server.tick(edit self, now: Duration, edit out: Outbox) {
 pub fn Server.restart(edit self, edit out: Outbox) {
   claim every history: List<Outcome> { is_sound_step(history, old self, old out, self, out) }
 
+  claim identical(@disk, old @disk)
+  claim @disk.voted_for is not none or @memory.status == :lost_work
+
   @memory = Memory { status: if @disk.voted_for is none { :lost_work } else { :voted } }
   @report(edit out)
 }
@@ -112,6 +121,11 @@ fn Server.holds_receipt(self, id: SubmissionId) -> Bool {
 
 fn Server.run(edit self, submission: Submission, edit out: Outbox) {
   claim every history: List<Outcome> { is_sound_step(history, old self, old out, self, out) }
+
+  // Receipts and new documents carry the number of the epoch that they were really made in.
+  claim @memory.batch.receipts.get(submission.id) is some(receipt)
+    and receipt.epoch == @disk.epoch.number
+  claim before Submission.change(_, _, made_in) { made_in == old @disk.epoch.number }
 
   epoch = @disk.epoch.number
   cancels = @attempts_at(submission.id)
@@ -241,6 +255,15 @@ fn Server.report(self, edit out: Outbox) {
 fn Server.catch_up(edit self, epoch: Epoch, edit out: Outbox) {
   claim every history: List<Outcome> {
     if has_opened(history, epoch) { is_sound_step(history, old self, old out, self, out) }
+  }
+
+  // No uncommitted row, receipt or write is carried into the new epoch.
+  claim if epoch.number > old @disk.epoch.number {
+    @disk.epoch == epoch
+      and @disk.voted_for is none
+      and @memory.batch.table.rows.is_empty()
+      and @memory.batch.receipts.is_empty()
+      and @memory.pending_writes.is_empty()
   }
 
   if epoch.number <= @disk.epoch.number { return }
